@@ -43,7 +43,10 @@ pub fn Threads.link(edit self, ids: [Text]) -> Joined {
   named = ids.filter_map(id => @conversation_of(id))
   conversation = named.min() else @start()
   absorbed = Set.of(named.filter(other => other != conversation)).keys()
-  prove every was in named { any id in ids { (old self).conversation_of(id) == was } }
+  prove every was in named {
+    any id in ids { (old self).conversation_of(id) == was }
+  }
+
   prove every was in absorbed { named.has(was) }
   prove named.has(conversation) or conversation == old @roots.size
   @absorb(absorbed, conversation)
