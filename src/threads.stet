@@ -20,6 +20,9 @@ pub fn Threads.new() -> Threads { Threads {} }
 
 pub fn Threads.conversation_of(self, id: Str) -> Conversation? { @roots[try @first_home.get(id)] }
 
+// Returns the conversation that this one is now part of, which may be itself.
+pub fn Threads.current(self, conversation: Conversation) -> Conversation { @roots[conversation] }
+
 // Records a message, given its own id and those of the earlier messages.
 pub fn Threads.link(edit self, ids: [Text]) -> Joined {
   // All of the message's ids are now in one conversation.
