@@ -1,0 +1,67 @@
+import ./samples { mail }
+
+// A schedule with its ledger, and a clock that the test moves.
+type Bench {
+  schedule: Schedule,
+  book: Ledger = Ledger.new(),
+  now: MonotonicTime = MonotonicTime.distant_past(),
+}
+
+fn bench(max_running: Size = 8) -> Bench { Bench { schedule: Schedule.new(max_running) } }
+
+fn Bench.arrive(edit self, id: Str, earlier: Str = "") {
+  @now += 1ms
+  envelope = samples.envelope(mail(id, earlier))
+  @schedule.add(@book.admit(envelope), Waiting { file: id, envelope, arrived: @now })
+}
+
+// Starts every turn that can start, and expects them to be for these messages.
+fn Bench.start(edit self, expected: [Str]) -> List<Turn> {
+  var turns = List<Turn>()
+  while @schedule.start(@book, @now) is some(turn) { turns.push(turn) }
+  expect turns.map(turn => turn.message.file).join(" ") == expected.join(" ")
+  turns
+}
+
+fn Bench.deliver(edit self, turns: [Turn]) {
+  @now += 1ms
+  for turn in turns {
+    _ = @book.reserve(turn.conversation, turn.message.envelope)
+    @book.note_delivered(turn.message.envelope)
+    @schedule.finish(@book, turn, @now)
+  }
+}
+
+test "unrelated messages run together, and related ones in order" {
+  var desk = bench()
+  desk.arrive("a")
+  desk.arrive("b", "a")
+  desk.arrive("x")
+  desk.deliver(desk.start(["a", "x"]))
+  desk.deliver(desk.start(["b"]))
+  _ = desk.start([])
+  expect desk.schedule.is_finished()
+}
+
+test "a long conversation doesn't keep the others waiting" {
+  var desk = bench(max_running: 1)
+  desk.arrive("a")
+  desk.arrive("b", "a")
+  desk.arrive("x")
+  for id in ["a", "x", "b"] { desk.deliver(desk.start([id])) }
+}
+
+test "a message that joins two busy conversations waits for both" {
+  var desk = bench()
+  desk.arrive("a")
+  desk.arrive("x")
+  turns = desk.start(["a", "x"])
+  desk.arrive("y", "x")
+  desk.arrive("b", "x a")
+
+  first = each(0, 1)
+  desk.deliver([turns[first]])
+  _ = desk.start([])
+  desk.deliver([turns[1 - first]])
+  for id in ["y", "b"] { desk.deliver(desk.start([id])) }
+}
