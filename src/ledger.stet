@@ -10,7 +10,7 @@ pub type Change =
   | linked(Link)
   | reserved(Conversation, Reserved)
   | merged(Conversation, tickets: List<Text>)
-  | delivered(key: Text, id: Text)
+  | delivered(Conversation, key: Text, id: Text)
 
 pub Change is Bytes { is_saved = true }
 
@@ -18,6 +18,7 @@ pub type Ledger {
   conversations: Conversations = Conversations.new(),
   // A conversation has several tickets only between a join and the merge that follows it.
   tickets: Map<Conversation, List<Reserved>> = Map(),
+  with_mail: Set<Conversation> = Set(),
   delivered_keys: Set<Text> = Set(),
   delivered_ids: Set<Text> = Set(),
   unsaved: List<Change> = [],
@@ -39,6 +40,11 @@ pub fn Ledger.needs_merge(self, conversation: Conversation) -> Bool {
 
 pub fn Ledger.unmerged(self) -> List<Conversation> {
   @tickets.keys().filter(conversation => @needs_merge(conversation))
+}
+
+// Whether any of the conversation's messages has reached a ticket.
+pub fn Ledger.has_mail(self, conversation: Conversation) -> Bool {
+  @with_mail.has(@current(conversation))
 }
 
 pub fn Ledger.has_delivered(self, envelope: Envelope) -> Bool { @delivered_keys.has(envelope.key) }
@@ -73,8 +79,8 @@ pub fn Ledger.note_united(edit self, conversation: Conversation, united: [Reserv
   }
 }
 
-pub fn Ledger.note_delivered(edit self, envelope: Envelope) {
-  @record(:delivered(envelope.key, envelope.id))
+pub fn Ledger.note_delivered(edit self, conversation: Conversation, envelope: Envelope) {
+  @record(:delivered(conversation, envelope.key, envelope.id))
 }
 
 // Returns the changes since the last call. They have to be saved before anything acts on them.
@@ -91,7 +97,8 @@ pub fn Ledger.apply(edit self, change: Change) {
     :reserved(conversation, ticket) => @tickets_to_edit(conversation).push(ticket)
     :merged(conversation, ids) =>
       @tickets_to_edit(conversation).retain(each => not ids.has(each.id))
-    :delivered(key, id) => {
+    :delivered(conversation, key, id) => {
+      @with_mail.add(@current(conversation))
       @delivered_keys.add(key)
       @delivered_ids.add(id)
     }
@@ -106,6 +113,7 @@ fn Ledger.tickets_to_edit(edit self, conversation: Conversation) -> edit List<Re
 fn Ledger.link(edit self, link: Link) -> Joined {
   joined = @conversations.add(link)
   for other in joined.absorbed {
+    if @with_mail.swap_remove(other) { @with_mail.add(joined.conversation) }
     moved = @tickets.swap_remove(other) else continue
     @tickets.get_or_insert(joined.conversation, []).append(moved)
   }

@@ -41,7 +41,7 @@ test "the journal brings back the same ledger"
   for id in ["a", "b"] { _ = ledger.tickets_for(mail(id)) }
   saved.save(edit ledger)
   ledger.note_united(0, ledger.tickets_for(mail("c", "a b")))
-  ledger.note_delivered(samples.envelope(mail("a")))
+  ledger.note_delivered(0, samples.envelope(mail("a")))
   saved.save(edit ledger)
 
   Disk.restart(0)

@@ -27,7 +27,7 @@ fn Bench.deliver(edit self, turns: [Turn]) {
   @now += 1ms
   for turn in turns {
     _ = @book.reserve(turn.conversation, turn.message.envelope)
-    @book.note_delivered(turn.message.envelope)
+    @book.note_delivered(turn.conversation, turn.message.envelope)
     @schedule.finish(@book, turn, @now)
   }
 }
