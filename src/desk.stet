@@ -4,11 +4,9 @@ import error
 import ./jobs { Event, Job }
 import ./journal { Journal }
 import ./ledger { Ledger }
-import ./schedule { Schedule, Turn, Waiting }
+import ./schedule { Policy, Schedule, Turn, Waiting }
 import ./spool { Spool }
 import ./tickets { Filed }
-
-pub data Policy { max_jobs: Size }
 
 const scan_interval = 1s
 
@@ -27,13 +25,15 @@ pub unique type Desk {
 pub fn Desk.open(take folders: Spool, policy: Policy) -> Desk {
   var book = Ledger.new()
   log = Journal.open(folders.state_folder(), edit book)
-  Desk { spool: folders, journal: log, book, schedule: Schedule.new(policy.max_jobs) }
+  Desk { spool: folders, journal: log, book, schedule: Schedule.new(policy) }
 }
 
 pub fn Desk.is_running(self) -> Bool { @schedule.is_running() }
 
 // When there may be more jobs, if no event comes first.
-pub fn Desk.next_wake(self) -> MonotonicTime { @next_scan }
+pub fn Desk.next_wake(self) -> MonotonicTime {
+  min(@next_scan, @schedule.next_time() else @next_scan)
+}
 
 // Returns the jobs that can start now. What they depend on is on disk by then.
 pub fn Desk.start_jobs(edit self) -> List<Job> {

@@ -4,7 +4,8 @@
 import cli
 import io
 import web
-import ./desk { Desk, Policy }
+import ./desk { Desk }
+import ./schedule { Policy }
 import ./spool { Spool }
 import ./tickets { TicketSystem }
 import ./worker
@@ -12,14 +13,16 @@ import ./worker
 // Turns the mail that arrives in SPOOL/new into tickets.
 data Options {
   spool: cli.File,
-  jobs: Jobs = 8,  // how many conversations to work on at once
-  drain: Bool,     // stop when there's nothing left to do
+  jobs: Jobs = 8,    // how many conversations to work on at once
+  hold: Hold = 30s,  // how long a reply waits for its parent
+  drain: Bool,       // stop when there's nothing left to do
 }
 
 Options is cli.Cli { spool as "SPOOL" }
 
 // Each job has a task and a connection of its own.
 type Jobs = Int where 1 <= it <= 256
+type Hold = Duration where it >= 0s
 
 fn run(options: Options, system: TicketSystem) -> u8 {
   top = options.spool.path()
@@ -28,7 +31,7 @@ fn run(options: Options, system: TicketSystem) -> u8 {
     return io.report(1, "threader: another worker is using {top.display()}")
   }
 
-  var state = Desk.open(folders, Policy { max_jobs: options.jobs })
+  var state = Desk.open(folders, Policy { max_running: options.jobs, hold: options.hold })
   worker.run(edit state, system, options.jobs, options.drain)
   0
 }

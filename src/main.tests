@@ -85,6 +85,24 @@ test "tickets that are being opened as their conversations join end up as one" {
   })
 }
 
+test "a reply that comes first waits briefly for its parent" {
+  with_desk(() => {
+    arrive("1", mail("b", "a"))
+    arrive("2", mail("y", "x"))
+    _ = start_command("spool --hold 10s")
+    wait(5s)
+    arrive("3", mail("a"))
+    wait(3s)
+    expect Peers.summary() == "open: a b"
+    wait(3s)
+    expect Peers.summary() == "open: a b; open: y"
+
+    arrive("4", mail("x"))
+    wait(2s)
+    expect Peers.summary() == "open: a b; open: y x" and Peers.tickets.size == 2
+  })
+}
+
 test "a file that's replaced during its turn isn't taken for done" {
   with_desk(() => {
     Peers.delay_ms = 4000

@@ -7,7 +7,9 @@ type Bench {
   now: MonotonicTime = MonotonicTime.distant_past(),
 }
 
-fn bench(max_running: Size = 8) -> Bench { Bench { schedule: Schedule.new(max_running) } }
+fn bench(max_running: Size = 8) -> Bench {
+  Bench { schedule: Schedule.new(Policy { max_running }) }
+}
 
 fn Bench.arrive(edit self, id: Str, earlier: Str = "") {
   @now += 1ms
@@ -64,4 +66,41 @@ test "a message that joins two busy conversations waits for both" {
   _ = desk.start([])
   desk.deliver([turns[1 - first]])
   for id in ["y", "b"] { desk.deliver(desk.start([id])) }
+}
+
+test "a reply waits for its parent, and then follows it" {
+  var desk = bench()
+  desk.arrive("c", "a b")
+  desk.arrive("b", "a")
+  desk.now += 29s
+  _ = desk.start([])
+  desk.arrive("a")
+  for id in ["a", "b", "c"] { desk.deliver(desk.start([id])) }
+}
+
+test "a reply goes ahead without its parent once the hold is over" {
+  var desk = bench()
+  desk.arrive("b", "a")
+  _ = desk.start([])
+  expect desk.schedule.next_time() == desk.now + 30s
+  desk.now += 30s
+  _ = desk.start(["b"])
+}
+
+test "a reply stays behind a parent that's being held" {
+  var desk = bench()
+  desk.arrive("c", "b")
+  desk.now += 20s
+  desk.arrive("b", "a")
+  desk.now += 20s
+  _ = desk.start([])
+  desk.now += 10s
+  for id in ["b", "c"] { desk.deliver(desk.start([id])) }
+}
+
+test "messages that name each other as parents don't wait for ever" {
+  var desk = bench()
+  desk.arrive("a", "b")
+  desk.arrive("b", "a")
+  for id in ["a", "b"] { desk.deliver(desk.start([id])) }
 }
