@@ -1,6 +1,5 @@
 // Owns all of the state. It takes in mail, hands out jobs and records how they ended, one thing at
 // a time, so no two decisions can race.
-import error
 import ./jobs { Event, Job }
 import ./journal { Journal }
 import ./ledger { Ledger }
@@ -11,12 +10,15 @@ import ./tickets { Filed }
 const scan_interval = 1s
 
 pub unique type Desk {
+  policy: Policy,
   spool: Spool,
   journal: Journal,
   book: Ledger,
   schedule: Schedule,
   // The files in the inbox that are in the schedule.
   scheduled: Set<Text> = Set(),
+  // How many scans in a row have failed to read each file.
+  unreadable: Map<Text, Size> = Map(),
   next_scan: MonotonicTime = MonotonicTime.distant_past(),
   // Whether the last scan found nothing to do, with no job under way.
   pub readonly is_idle: Bool = false,
@@ -25,7 +27,7 @@ pub unique type Desk {
 pub fn Desk.open(take folders: Spool, policy: Policy) -> Desk {
   var book = Ledger.new()
   log = Journal.open(folders.state_folder(), edit book)
-  Desk { spool: folders, journal: log, book, schedule: Schedule.new(policy) }
+  Desk { policy, spool: folders, journal: log, book, schedule: Schedule.new(policy) }
 }
 
 pub fn Desk.is_running(self) -> Bool { @schedule.is_running() }
@@ -48,15 +50,25 @@ pub fn Desk.start_jobs(edit self) -> List<Job> {
 }
 
 fn Desk.scan(edit self) {
+  unreadable = replace(edit @unreadable, Map())
   for file in @spool.list() {
     if @scheduled.has(file) { continue }
-    envelope = (@spool.read(file) else continue).envelope
+    mail = @spool.read(file) catch e {
+      @record_unreadable(file, (unreadable.get(file) else 0) + 1, "{e}")
+      continue
+    }
+
+    envelope = (mail else continue).envelope
     @schedule.add(@book.admit(envelope), Waiting { file, envelope, arrived: Clock.monotonic() })
     @scheduled.add(file)
   }
 
-  @is_idle = @schedule.is_finished()
+  @is_idle = @schedule.is_finished() and @unreadable.is_empty()
   @next_scan = Clock.monotonic() + scan_interval
+}
+
+fn Desk.record_unreadable(edit self, file: Str, failures: Size, reason: LogLine) {
+  if failures < @policy.attempts { @unreadable[file] = failures } else { @set_aside(file, reason) }
 }
 
 // A backlog can be large, so a message's text is only in memory during its turn.
@@ -66,7 +78,8 @@ fn Desk.prepare(edit self, turn: Turn) -> Job? {
     Log.line("{file}: is on its ticket already")
     @spool.archive(file, envelope)
   } else if @spool.read_again(file, envelope) is some(mail) {
-    return Job { turn, reserved: @book.reserve(turn.conversation, envelope), mail }
+    reserved = @book.reserve(turn.conversation, envelope)
+    return Job { turn, reserved, mail, is_last_attempt: @policy.is_last_attempt(turn.message) }
   }
 
   @finish(turn)
@@ -74,9 +87,13 @@ fn Desk.prepare(edit self, turn: Turn) -> Job? {
 }
 
 pub fn Desk.handle(edit self, event: Event) {
-  match event {
-    :filed(job, filed) => @record_delivery(job, filed)
-    :failed(_, reason) => fail error.other("{reason}")
+  match event.outcome {
+    :filed(filed) => @record_delivery(event.job, filed)
+    :failed(reason) => @record_failure(event.job.turn, reason)
+    :outage(reason, pause) => {
+      Log.line("the ticket system is unavailable, so waiting {pause}: {reason}")
+      @schedule.pause(@book, event.job.turn, Clock.monotonic(), pause)
+    }
   }
 }
 
@@ -99,6 +116,21 @@ fn Desk.record_delivery(edit self, job: Job, filed: Filed) {
   }
 
   Log.line("{file}: {action} ticket {filed.ticket}")
+}
+
+fn Desk.record_failure(edit self, turn: Turn, reason: LogLine) {
+  Waiting { file, envelope, .. } = turn.message
+  if @schedule.retry(@book, turn, Clock.monotonic()) {
+    return Log.line("{file}: will be tried again: {reason}")
+  }
+
+  if @spool.read_again(file, envelope) is not none { @set_aside(file, reason) }
+  @scheduled.swap_remove(file)
+}
+
+fn Desk.set_aside(self, file: Str, reason: LogLine) {
+  @spool.set_aside(file, reason)
+  Log.line("{file}: set aside: {reason}")
 }
 
 fn Desk.finish(edit self, turn: Turn) {

@@ -10,7 +10,12 @@ pub data Ticket {
   texts: Map<Text, Text> = Map(),
 }
 
-pub shared type FakeTickets { pub tickets: Map<Text, Ticket> = Map(), pub delay_ms: Int = 0 }
+pub shared type FakeTickets {
+  pub tickets: Map<Text, Ticket> = Map(),
+  pub delay_ms: Int = 0,
+  // Any call that has this in its body fails.
+  pub poison: Text? = none,
+}
 
 pub FakeTickets is Peers {
   fn respond(edit self, request: PeerRequest) -> FakeResponse {
@@ -18,6 +23,8 @@ pub FakeTickets is Peers {
       return FakeResponse { status: 401 }
     }
 
+    if request.route is ["GET", "health"] { return FakeResponse {} }
+    if @poison is some(word) and request.body.contains(word) { return FakeResponse { status: 500 } }
     FakeResponse { ..answer(edit @tickets, request), delay_ms: @delay_ms }
   }
 }

@@ -3,14 +3,24 @@ import ./message { Message }
 import ./schedule { Turn }
 import ./tickets { Filed, Reserved, TicketSystem }
 
-pub data Job { turn: Turn, reserved: List<Reserved>, mail: Message }
+pub data Job { turn: Turn, reserved: List<Reserved>, mail: Message, is_last_attempt: Bool }
 
-pub type Event = filed(Job, Filed) | failed(Job, reason: Text)
+pub type Outcome = filed(Filed) | failed(reason: LogLine) | outage(reason: LogLine, pause: Duration)
+
+pub data Event { job: Job, outcome: Outcome }
 
 pub fn perform(system: TicketSystem, take job: Job) -> Event {
-  filed = system.deliver(job.reserved, job.mail) catch e {
-    return :failed(job, e.operator_message())
+  // An outage can end between a failed call and the check that follows it. So before a message is
+  // given up, the ticket system has to have been well beforehand too.
+  if job.is_last_attempt {
+    system.check_health() catch e {
+      return Event { job, outcome: :outage("{e}", tickets.pause_after(e)) }
+    }
   }
 
-  :filed(job, filed)
+  outcome = Outcome.filed(system.deliver(job.reserved, job.mail)) catch e {
+    if system.outage(e) is some(pause) { :outage("{e}", pause) } else { :failed("{e}") }
+  }
+
+  Event { job, outcome }
 }

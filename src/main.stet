@@ -13,16 +13,19 @@ import ./worker
 // Turns the mail that arrives in SPOOL/new into tickets.
 data Options {
   spool: cli.File,
-  jobs: Jobs = 8,    // how many conversations to work on at once
-  hold: Hold = 30s,  // how long a reply waits for its parent
-  drain: Bool,       // stop when there's nothing left to do
+  jobs: Jobs = 8,            // how many conversations to work on at once
+  hold: Delay = 30s,         // how long a reply waits for its parent
+  attempts: Attempts = 5,    // how many failures set a message aside
+  retry_delay: Delay = 10s,  // the wait after a message's first failure, which then doubles
+  drain: Bool,               // stop when there's nothing left to do
 }
 
 Options is cli.Cli { spool as "SPOOL" }
 
 // Each job has a task and a connection of its own.
 type Jobs = Int where 1 <= it <= 256
-type Hold = Duration where it >= 0s
+type Attempts = Size where it >= 1
+type Delay = Duration where it >= 0s
 
 fn run(options: Options, system: TicketSystem) -> u8 {
   top = options.spool.path()
@@ -31,7 +34,14 @@ fn run(options: Options, system: TicketSystem) -> u8 {
     return io.report(1, "threader: another worker is using {top.display()}")
   }
 
-  var state = Desk.open(folders, Policy { max_running: options.jobs, hold: options.hold })
+  policy = Policy {
+    max_running: options.jobs,
+    hold: options.hold,
+    attempts: options.attempts,
+    retry_delay: options.retry_delay,
+  }
+
+  var state = Desk.open(folders, policy)
   worker.run(edit state, system, options.jobs, options.drain)
   0
 }

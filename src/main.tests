@@ -1,6 +1,7 @@
 // These tests run the real main on a simulated machine, against a fake ticket system.
 import server/scenarios {
-  Peers, main_host, peer_address, run_command, start_command, wait, write_file,
+  Behavior, Peers, checkpoint, main_host, peer_address, read_file, run_command, set_peer,
+  set_peer_behavior, start_command, wait, write_file,
 }
 import ./fake_tickets { FakeTickets }
 import ./samples { mail }
@@ -112,6 +113,70 @@ test "a file that's replaced during its turn isn't taken for done" {
     arrive("1", mail("x"))
     wait(1m)
     expect Peers.summary() == "open: a; open: x"
+  })
+}
+
+test "a message that keeps failing is set aside, and can be put back" {
+  with_desk(() => {
+    Peers.poison = "Bad"
+    arrive("1", mail("a", subject: "Bad"))
+    arrive("2", mail("b", "a"))
+    arrive("3", mail("x"))
+    worker_process = start_command("spool --attempts 3")
+    wait(5s)
+    expect Peers.summary() == "open: x"
+    wait(1m)
+    expect Peers.summary() == "open: b; open: x" and files_in("failed") == ["1"]
+    expect worker_process.stderr().count("will be tried again") == 2
+    expect read_file("spool/failed.log") is some(log) and log.contains("500")
+
+    Peers.poison = none
+    arrive("1", mail("a", subject: "Bad"))
+    wait(5s)
+    expect Peers.summary() == "open: b a; open: x"
+  })
+}
+
+test "a file that isn't mail is set aside, without replacing an earlier one" {
+  with_desk(() => {
+    for junk in ["junk", "more junk"] {
+      arrive("1", junk)
+      expect drain().contains("set aside: it has no From address")
+    }
+
+    expect files_in("failed").size == 2 and read_file("spool/failed/1") == "junk"
+  })
+}
+
+test "an outage sets nothing aside, and isn't met with a call for every message" {
+  with_desk(() => {
+    for n in 0..20 { arrive("{n}", mail("m{n}")) }
+    set_peer("tickets", each(:down, :stall, :status(500), :status(503), :status(401)))
+    since = checkpoint()
+    worker_process = start_command("spool --attempts {each(1, 5)} --jobs 2")
+    wait(1m)
+    expect since.outgoing_calls("PUT").size <= 2 * 13
+    expect not worker_process.stderr().contains("will be tried again")
+
+    set_peer("tickets", :ok)
+    wait(1m)
+    expect files_in("done").size == 20
+  })
+}
+
+test "a ticket system that asks for a rest gets it" {
+  with_desk(() => {
+    arrive("1", mail("a"))
+    busy = Behavior { path: "/tickets", response: :status(429), headers: [("retry-after", "120")] }
+    set_peer_behavior("tickets", busy)
+    _ = start_command("spool --attempts 1")
+    wait(1s)
+    set_peer("tickets", :ok)
+    set_peer_behavior("tickets", Behavior { path: "/tickets" })
+    wait(110s)
+    expect Peers.summary() == ""
+    wait(20s)
+    expect Peers.summary() == "open: a"
   })
 }
 

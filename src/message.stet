@@ -28,6 +28,10 @@ pub data Message {
 
 pub data NoSender {}
 
+pub NoSender is Shown {
+  fn text(self) -> LogLine { "it has no From address" }
+}
+
 pub fn parse(file: [u8]) -> Message {
   // A customer's damaged mail is still worth what can be read of it.
   (root, _damage) = mime.parse(file, mime.Limits {})

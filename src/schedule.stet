@@ -6,17 +6,21 @@ import ./message { Envelope }
 import ./threads { Conversation, Joined }
 
 // A message that's still in the inbox.
-pub data Waiting { file: Text, envelope: Envelope, arrived: MonotonicTime }
+pub data Waiting { file: Text, envelope: Envelope, arrived: MonotonicTime, failures: Size = 0 }
 
 pub data Turn { conversation: Conversation, message: Waiting }
 
-// A conversation's messages, oldest first.
-type Lane { messages: List<Waiting> = [] }
+// A conversation's messages, oldest first. After a failure they all wait, to keep their order.
+type Lane { messages: List<Waiting> = [], not_before: MonotonicTime = MonotonicTime.distant_past() }
 
 pub data Policy {
   max_running: Size = 8,
-  hold: Duration = 30s,  // how long a reply waits for a parent that hasn't arrived
+  hold: Duration = 30s,         // how long a reply waits for a parent that hasn't arrived
+  attempts: Size = 5,           // how many times a message may fail
+  retry_delay: Duration = 10s,  // the wait after its first failure, which doubles after each one
 }
+
+pub fn Policy.is_last_attempt(self, waiting: Waiting) -> Bool { waiting.failures + 1 >= @attempts }
 
 pub type Schedule {
   policy: Policy,
@@ -27,6 +31,7 @@ pub type Schedule {
   running: List<Conversation> = [],
   // When to look at each lane again. A busy lane is put back here when its turn ends.
   agenda: Agenda<Conversation> = Agenda.new(),
+  paused_until: MonotonicTime = MonotonicTime.distant_past(),
 }
   claim @running.size <= @policy.max_running
 
@@ -37,13 +42,15 @@ pub fn Schedule.is_finished(self) -> Bool { @lanes.is_empty() and @running.is_em
 
 // When a turn may next start, unless a message arrives or a turn ends first.
 pub fn Schedule.next_time(self) -> MonotonicTime? {
-  if @running.size < @policy.max_running { @agenda.next_time() } else { none }
+  if @running.size >= @policy.max_running { return none }
+  max(try @agenda.next_time(), @paused_until)
 }
 
 pub fn Schedule.add(edit self, joined: Joined, take waiting: Waiting) {
   var lane = @lanes.swap_remove(joined.conversation) else Lane {}
   for other in joined.absorbed {
     absorbed = @lanes.swap_remove(other) else continue
+    lane.not_before = max(lane.not_before, absorbed.not_before)
     lane.messages.append(absorbed.messages)
   }
 
@@ -64,7 +71,7 @@ pub fn Schedule.start(edit self, book: Ledger, now: MonotonicTime) -> Turn? {
     every other in old @running { book.current(other) != book.current(turn.conversation) }
   }
 
-  if @running.size >= @policy.max_running { return none }
+  if @running.size >= @policy.max_running or now < @paused_until { return none }
   while @agenda.pop_due(now) is some(conversation) {
     if @running.any(other => book.current(other) == book.current(conversation)) { continue }
     turn = @take_turn(book, conversation, now) else continue
@@ -94,6 +101,8 @@ type Choice = message(at: Size) | held_until(MonotonicTime) | nothing
 
 // Chooses the oldest message that isn't waiting for its parent.
 fn Schedule.choose(self, book: Ledger, lane: Lane, now: MonotonicTime) -> Choice {
+  if now < lane.not_before { return :held_until(lane.not_before) }
+
   var first_release: MonotonicTime? = none
   for at, waiting in lane.messages {
     parent = waiting.envelope.earlier.last() else return :message(at)
@@ -122,4 +131,39 @@ fn Schedule.remove_message(edit self, conversation: Conversation, at: Size) -> W
 pub fn Schedule.finish(edit self, book: Ledger, turn: Turn, now: MonotonicTime) {
   @running.remove(@running.find(turn.conversation) else panic("the turn was started"))
   @agenda.add(book.current(turn.conversation), now)
+}
+
+// Ends a turn that failed. Returns false if its message has had all of its attempts.
+pub fn Schedule.retry(edit self, book: Ledger, turn: Turn, now: MonotonicTime) -> Bool {
+  @finish(book, turn, now)
+  if @policy.is_last_attempt(turn.message) { return false }
+
+  failures = turn.message.failures + 1
+  var delay = @policy.retry_delay
+  for _ in 1..failures { delay = delay * 2 }
+  @put_back(book.current(turn.conversation), Waiting { ..turn.message, failures }, now + delay)
+  true
+}
+
+// Ends a turn that met an outage, which doesn't count against its message. No turn starts for a
+// while, since it would only meet the outage too.
+pub fn Schedule.pause(edit self, book: Ledger, turn: Turn, now: MonotonicTime, length: Duration) {
+  @finish(book, turn, now)
+  @put_back(book.current(turn.conversation), turn.message, now)
+  @paused_until = max(@paused_until, now + length)
+}
+
+fn Schedule.put_back(
+  edit self,
+  conversation: Conversation,
+  take waiting: Waiting,
+  not_before: MonotonicTime,
+) {
+  @waiting_ids.increment(waiting.envelope.id)
+  edit lane = @lanes.get_or_insert(conversation, Lane {})
+  lane.not_before = max(lane.not_before, not_before)
+  lane.messages.insert(
+    lane.messages.partition_point(each => each.arrived < waiting.arrived),
+    waiting,
+  )
 }

@@ -104,3 +104,31 @@ test "messages that name each other as parents don't wait for ever" {
   desk.arrive("b", "a")
   for id in ["a", "b"] { desk.deliver(desk.start([id])) }
 }
+
+test "a failing message is tried at doubling intervals, ahead of its replies, and then given up" {
+  var desk = bench()
+  desk.arrive("a")
+  desk.arrive("b", "a")
+  for delay in [10s, 20s, 40s, 80s] {
+    turns = desk.start(["a"])
+    expect desk.schedule.retry(desk.book, turns[0], desk.now)
+    _ = desk.start([])
+    expect desk.schedule.next_time() == desk.now + delay
+    desk.now += delay
+  }
+
+  last_turns = desk.start(["a"])
+  expect not desk.schedule.retry(desk.book, last_turns[0], desk.now)
+  _ = desk.start(["b"])
+}
+
+test "an outage pauses every conversation, and uses up no attempt" {
+  var desk = bench()
+  desk.arrive("a")
+  turns = desk.start(["a"])
+  desk.schedule.pause(desk.book, turns[0], desk.now, 5s)
+  desk.arrive("x")
+  _ = desk.start([])
+  desk.now += 5s
+  expect desk.start(["a", "x"])[0] == turns[0]
+}

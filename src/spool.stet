@@ -2,12 +2,13 @@
 // crash can't lose it.
 import io
 import tasks
+import uuid
 import ./message { Envelope, Message }
 
 pub type Spool { top: Path }
 
 // Anyone can send mail, so a file that's built to stall the parser mustn't stop the worker.
-const parse_limits = tasks.Limits { cpu: :total(20s) }
+const parse_limits = tasks.Limits { cpu: :total(10s) }
 
 pub fn Spool.create(top: Path) -> Spool {
   for name in ["new", "done", "state"] { io.make_folders("{top}/{name}") }
@@ -28,9 +29,10 @@ pub fn Spool.read(self, file: Str) -> Message? {
   tasks.isolated(limits: parse_limits, () => message.parse(contents))
 }
 
-// Returns none if the file no longer holds this message.
+// Returns none if the file no longer holds this message. If it can't be read now, the next scan
+// finds that out and reports it.
 pub fn Spool.read_again(self, file: Str, envelope: Envelope) -> Message? {
-  mail = try @read(file)
+  mail = try (@read(file) catch _ { none })
   if mail.envelope.key == envelope.key { mail } else { none }
 }
 
@@ -39,5 +41,20 @@ pub fn Spool.read_again(self, file: Str, envelope: Envelope) -> Message? {
 pub fn Spool.archive(self, file: Str, envelope: Envelope) {
   if @read_again(file, envelope) is none { return }
   io.make_folders("{@top}/done")
-  io.rename(@in_inbox(file), "{@top}/done/{envelope.key}.eml")
+  @move(file, "{@top}/done/{envelope.key}.eml")
+}
+
+// Moves a file to failed/, and adds the reason to failed.log.
+pub fn Spool.set_aside(self, file: Str, reason: LogLine) {
+  io.make_folders("{@top}/failed")
+  is_taken = io.stat_no_follow("{@top}/failed/{file}") is not none
+  name: Text = if is_taken { "{uuid.v4(Random.bytes(16))}.eml" } else { file }
+  line: LogLine = "{Clock.now()} {name}: {reason}"
+  io.append_lines("{@top}/failed.log", "{line}\n")
+  @move(file, "{@top}/failed/{name}")
+}
+
+// If a power cut undoes a move, the file is just dealt with again.
+fn Spool.move(self, file: Str, to: Path) {
+  io.rename(@in_inbox(file), to, durable: false) catch io.Error { reason: :missing, .. } {}
 }

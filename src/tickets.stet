@@ -5,6 +5,8 @@ import json { Json }
 import web
 import ./message { Message }
 
+const min_pause = 5s
+
 pub type TicketSystem { api: web.Client }
 
 // A ticket that has been given an id. The ticket system may not have heard of it yet.
@@ -97,6 +99,19 @@ fn TicketSystem.follow_merges(self, take start: Ticket) -> Ticket {
 
   ticket
 }
+
+// Returns how long to leave the ticket system alone, if it's to blame for a call's failure.
+// Returns none if it's well, so that the fault is likely the message's.
+pub fn TicketSystem.outage(self, failure: error.Error) -> Duration? {
+  pause = pause_after(failure)
+  if failure.code is "429" | "503" { return pause }
+  @check_health() catch _ { return pause }
+  none
+}
+
+pub fn pause_after(failure: error.Error) -> Duration { max(failure.wait(), min_pause) }
+
+pub fn TicketSystem.check_health(self) { _ = @api.get("/health") }
 
 fn TicketSystem.reopen(self, id: Str) { _ = @call("POST", "/tickets/{id}/reopen", "\{\}") }
 
