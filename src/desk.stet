@@ -5,6 +5,7 @@ import ./journal { Journal }
 import ./ledger { Ledger }
 import ./schedule { Policy, Schedule, Turn, Waiting }
 import ./spool { Spool }
+import ./threads { Conversation }
 import ./tickets { Filed }
 
 const scan_interval = 1s
@@ -27,7 +28,9 @@ pub unique type Desk {
 pub fn Desk.open(take folders: Spool, policy: Policy) -> Desk {
   var book = Ledger.new()
   log = Journal.open(folders.state_folder(), edit book)
-  Desk { policy, spool: folders, journal: log, book, schedule: Schedule.new(policy) }
+  var turns = Schedule.new(policy)
+  for conversation in book.unmerged() { turns.add_unmerged(conversation, Clock.monotonic()) }
+  Desk { policy, spool: folders, journal: log, book, schedule: turns }
 }
 
 pub fn Desk.is_running(self) -> Bool { @schedule.is_running() }
@@ -73,13 +76,20 @@ fn Desk.record_unreadable(edit self, file: Str, failures: Size, reason: LogLine)
 
 // A backlog can be large, so a message's text is only in memory during its turn.
 fn Desk.prepare(edit self, turn: Turn) -> Job? {
-  Waiting { file, envelope, .. } = turn.message
+  waiting = turn.message else return Job {
+    turn,
+    reserved: @book.tickets_of(turn.conversation),
+    mail: none,
+    is_last_attempt: false,
+  }
+
+  Waiting { file, envelope, .. } = waiting
   if @book.has_delivered(envelope) {
     Log.line("{file}: is on its ticket already")
     @spool.archive(file, envelope)
   } else if @spool.read_again(file, envelope) is some(mail) {
     reserved = @book.reserve(turn.conversation, envelope)
-    return Job { turn, reserved, mail, is_last_attempt: @policy.is_last_attempt(turn.message) }
+    return Job { turn, reserved, mail, is_last_attempt: @policy.is_last_attempt(waiting) }
   }
 
   @finish(turn)
@@ -88,7 +98,7 @@ fn Desk.prepare(edit self, turn: Turn) -> Job? {
 
 pub fn Desk.handle(edit self, event: Event) {
   match event.outcome {
-    :filed(filed) => @record_delivery(event.job, filed)
+    :filed(filed) => @record_success(event.job, filed)
     :failed(reason) => @record_failure(event.job.turn, reason)
     :outage(reason, pause) => {
       Log.line("the ticket system is unavailable, so waiting {pause}: {reason}")
@@ -97,16 +107,20 @@ pub fn Desk.handle(edit self, event: Event) {
   }
 }
 
-fn Desk.record_delivery(edit self, job: Job, filed: Filed) {
-  Waiting { file, envelope, .. } = job.turn.message
-  is_new = not @book.has_mail(job.turn.conversation)
+fn Desk.record_success(edit self, job: Job, filed: Filed) {
   @book.note_united(job.turn.conversation, job.reserved)
-  @book.note_delivered(job.turn.conversation, envelope)
+  for ticket in filed.merged { Log.line("merged ticket {ticket} into {filed.ticket}") }
+  if job.turn.message is some(waiting) { @record_delivery(job.turn.conversation, waiting, filed) }
+  @finish(job.turn)
+}
+
+fn Desk.record_delivery(edit self, conversation: Conversation, waiting: Waiting, filed: Filed) {
+  Waiting { file, envelope, .. } = waiting
+  is_new = not @book.has_mail(conversation)
+  @book.note_delivered(conversation, envelope)
   @journal.save(edit @book)
   @spool.archive(file, envelope)
-  @finish(job.turn)
 
-  for ticket in filed.merged { Log.line("merged ticket {ticket} into {filed.ticket}") }
   action: LogLine = if filed.was_reopened {
     "reopened"
   } else if is_new {
@@ -119,11 +133,12 @@ fn Desk.record_delivery(edit self, job: Job, filed: Filed) {
 }
 
 fn Desk.record_failure(edit self, turn: Turn, reason: LogLine) {
-  Waiting { file, envelope, .. } = turn.message
-  if @schedule.retry(@book, turn, Clock.monotonic()) {
-    return Log.line("{file}: will be tried again: {reason}")
-  }
+  will_retry = @schedule.retry(@book, turn, Clock.monotonic())
+  waiting = turn.message else return Log.line("a merge will be tried again: {reason}")
+  Waiting { file, envelope, .. } = waiting
+  if will_retry { return Log.line("{file}: will be tried again: {reason}") }
 
+  // The links that this message made are on disk already, so any merge is still owed.
   if @spool.read_again(file, envelope) is not none { @set_aside(file, reason) }
   @scheduled.swap_remove(file)
 }
@@ -135,5 +150,5 @@ fn Desk.set_aside(self, file: Str, reason: LogLine) {
 
 fn Desk.finish(edit self, turn: Turn) {
   @schedule.finish(@book, turn, Clock.monotonic())
-  @scheduled.swap_remove(turn.message.file)
+  if turn.message is some(waiting) { @scheduled.swap_remove(waiting.file) }
 }

@@ -3,7 +3,7 @@ import ./message { Message }
 import ./schedule { Turn }
 import ./tickets { Filed, Reserved, TicketSystem }
 
-pub data Job { turn: Turn, reserved: List<Reserved>, mail: Message, is_last_attempt: Bool }
+pub data Job { turn: Turn, reserved: List<Reserved>, mail: Message?, is_last_attempt: Bool }
 
 pub type Outcome = filed(Filed) | failed(reason: LogLine) | outage(reason: LogLine, pause: Duration)
 
@@ -18,9 +18,14 @@ pub fn perform(system: TicketSystem, take job: Job) -> Event {
     }
   }
 
-  outcome = Outcome.filed(system.deliver(job.reserved, job.mail)) catch e {
+  outcome = Outcome.filed(file(system, job)) catch e {
     if system.outage(e) is some(pause) { :outage("{e}", pause) } else { :failed("{e}") }
   }
 
   Event { job, outcome }
+}
+
+fn file(system: TicketSystem, job: Job) -> Filed {
+  mail = job.mail else return system.unite(job.reserved, subject: "")
+  system.deliver(job.reserved, mail)
 }

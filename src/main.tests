@@ -137,6 +137,31 @@ test "a message that keeps failing is set aside, and can be put back" {
   })
 }
 
+test "tickets are merged even if the message that joined them is set aside" {
+  with_desk(() => {
+    arrive("1", mail("a"))
+    arrive("2", mail("x"))
+    _ = drain()
+
+    Peers.poison = "into"
+    arrive("3", mail("b", "x a"))
+    worker_process = start_command("spool")
+    wait(5m)
+    expect files_in("failed") == ["3"] and Peers.summary() == "open: a; open: x"
+
+    Peers.poison = none
+    if each(true, false) {
+      wait(2m)
+    } else {
+      worker_process.signal(:kill)
+      _ = worker_process.wait_for_exit(1s)
+      _ = drain()
+    }
+
+    expect Peers.summary() == "open: a x"
+  })
+}
+
 test "a file that isn't mail is set aside, without replacing an earlier one" {
   with_desk(() => {
     for junk in ["junk", "more junk"] {

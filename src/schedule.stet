@@ -8,10 +8,17 @@ import ./threads { Conversation, Joined }
 // A message that's still in the inbox.
 pub data Waiting { file: Text, envelope: Envelope, arrived: MonotonicTime, failures: Size = 0 }
 
-pub data Turn { conversation: Conversation, message: Waiting }
+// A turn with no message merges the conversation's tickets. That's needed when the message that
+// joined them was set aside, removed or held.
+pub data Turn { conversation: Conversation, message: Waiting? }
+
+// A merge is never given up, since that would leave two open tickets.
+const merge_retry_delay = 1m
 
 // A conversation's messages, oldest first. After a failure they all wait, to keep their order.
 type Lane { messages: List<Waiting> = [], not_before: MonotonicTime = MonotonicTime.distant_past() }
+
+fn Lane.delay(edit self, until: MonotonicTime) { @not_before = max(@not_before, until) }
 
 pub data Policy {
   max_running: Size = 8,
@@ -50,7 +57,7 @@ pub fn Schedule.add(edit self, joined: Joined, take waiting: Waiting) {
   var lane = @lanes.swap_remove(joined.conversation) else Lane {}
   for other in joined.absorbed {
     absorbed = @lanes.swap_remove(other) else continue
-    lane.not_before = max(lane.not_before, absorbed.not_before)
+    lane.delay(absorbed.not_before)
     lane.messages.append(absorbed.messages)
   }
 
@@ -59,6 +66,12 @@ pub fn Schedule.add(edit self, joined: Joined, take waiting: Waiting) {
   @waiting_ids.increment(waiting.envelope.id)
   lane.messages.push(waiting)
   @lanes[joined.conversation] = lane
+}
+
+// Adds a conversation that an earlier run left with several tickets.
+pub fn Schedule.add_unmerged(edit self, conversation: Conversation, now: MonotonicTime) {
+  _ = @lanes.get_or_insert(conversation, Lane {})
+  @agenda.add(conversation, now)
 }
 
 // Starts the next turn, if there's room and one is due.
@@ -88,8 +101,9 @@ fn Schedule.take_turn(
   conversation: Conversation,
   now: MonotonicTime,
 ) -> Turn? {
-  match @choose(book, try @lanes.get(conversation), now) {
+  match @choose(book, conversation, try @lanes.get(conversation), now) {
     :message(at) => return Turn { conversation, message: @remove_message(conversation, at) }
+    :merge => return Turn { conversation, message: none }
     :held_until(time) => @agenda.add(conversation, time)
     :nothing => @lanes.swap_remove(conversation)
   }
@@ -97,10 +111,21 @@ fn Schedule.take_turn(
   none
 }
 
-type Choice = message(at: Size) | held_until(MonotonicTime) | nothing
+type Choice = message(at: Size) | merge | held_until(MonotonicTime) | nothing
 
 // Chooses the oldest message that isn't waiting for its parent.
-fn Schedule.choose(self, book: Ledger, lane: Lane, now: MonotonicTime) -> Choice {
+fn Schedule.choose(
+  self,
+  book: Ledger,
+  conversation: Conversation,
+  lane: Lane,
+  now: MonotonicTime,
+) -> Choice {
+  // A conversation stays in the schedule until it has no mail left, and one ticket at most.
+  claim if result is :nothing {
+    lane.messages.is_empty() and not book.needs_merge(conversation)
+  }
+
   if now < lane.not_before { return :held_until(lane.not_before) }
 
   var first_release: MonotonicTime? = none
@@ -114,6 +139,7 @@ fn Schedule.choose(self, book: Ledger, lane: Lane, now: MonotonicTime) -> Choice
     if first_release is none { first_release = release }
   }
 
+  if book.needs_merge(conversation) { return :merge }
   if first_release is some(time) { return :held_until(time) }
 
   // Any messages that are left name each other as parents, in a circle.
@@ -136,12 +162,17 @@ pub fn Schedule.finish(edit self, book: Ledger, turn: Turn, now: MonotonicTime) 
 // Ends a turn that failed. Returns false if its message has had all of its attempts.
 pub fn Schedule.retry(edit self, book: Ledger, turn: Turn, now: MonotonicTime) -> Bool {
   @finish(book, turn, now)
-  if @policy.is_last_attempt(turn.message) { return false }
+  conversation = book.current(turn.conversation)
+  waiting = turn.message else {
+    @lanes[conversation].delay(now + merge_retry_delay)
+    return true
+  }
 
-  failures = turn.message.failures + 1
+  if @policy.is_last_attempt(waiting) { return false }
   var delay = @policy.retry_delay
-  for _ in 1..failures { delay = delay * 2 }
-  @put_back(book.current(turn.conversation), Waiting { ..turn.message, failures }, now + delay)
+  for _ in 0..waiting.failures { delay = delay * 2 }
+  @lanes[conversation].delay(now + delay)
+  @put_back(conversation, Waiting { ..waiting, failures: waiting.failures + 1 })
   true
 }
 
@@ -149,21 +180,12 @@ pub fn Schedule.retry(edit self, book: Ledger, turn: Turn, now: MonotonicTime) -
 // while, since it would only meet the outage too.
 pub fn Schedule.pause(edit self, book: Ledger, turn: Turn, now: MonotonicTime, length: Duration) {
   @finish(book, turn, now)
-  @put_back(book.current(turn.conversation), turn.message, now)
+  if turn.message is some(waiting) { @put_back(book.current(turn.conversation), waiting) }
   @paused_until = max(@paused_until, now + length)
 }
 
-fn Schedule.put_back(
-  edit self,
-  conversation: Conversation,
-  take waiting: Waiting,
-  not_before: MonotonicTime,
-) {
+fn Schedule.put_back(edit self, conversation: Conversation, take waiting: Waiting) {
   @waiting_ids.increment(waiting.envelope.id)
-  edit lane = @lanes.get_or_insert(conversation, Lane {})
-  lane.not_before = max(lane.not_before, not_before)
-  lane.messages.insert(
-    lane.messages.partition_point(each => each.arrived < waiting.arrived),
-    waiting,
-  )
+  edit messages = @lanes[conversation].messages
+  messages.insert(messages.partition_point(each => each.arrived < waiting.arrived), waiting)
 }

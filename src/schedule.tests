@@ -21,15 +21,19 @@ fn Bench.arrive(edit self, id: Str, earlier: Str = "") {
 fn Bench.start(edit self, expected: [Str]) -> List<Turn> {
   var turns = List<Turn>()
   while @schedule.start(@book, @now) is some(turn) { turns.push(turn) }
-  expect turns.map(turn => turn.message.file).join(" ") == expected.join(" ")
+  expect turns.map(turn => turn.message?.file else "merge").join(" ") == expected.join(" ")
   turns
 }
 
 fn Bench.deliver(edit self, turns: [Turn]) {
   @now += 1ms
   for turn in turns {
-    _ = @book.reserve(turn.conversation, turn.message.envelope)
-    @book.note_delivered(turn.conversation, turn.message.envelope)
+    if turn.message is some(waiting) {
+      _ = @book.reserve(turn.conversation, waiting.envelope)
+      @book.note_delivered(turn.conversation, waiting.envelope)
+    }
+
+    @book.note_united(turn.conversation, @book.tickets_of(turn.conversation))
     @schedule.finish(@book, turn, @now)
   }
 }
@@ -131,4 +135,21 @@ test "an outage pauses every conversation, and uses up no attempt" {
   _ = desk.start([])
   desk.now += 5s
   expect desk.start(["a", "x"])[0] == turns[0]
+}
+
+test "tickets are merged while the message that joined them is held, however often that fails" {
+  var desk = bench()
+  for id in ["a", "x"] { desk.arrive(id) }
+  desk.deliver(desk.start(["a", "x"]))
+  desk.schedule.policy.hold = 24h
+  desk.arrive("c", "x a b")
+  for _ in 0..20 {
+    turns = desk.start(["merge"])
+    expect desk.schedule.retry(desk.book, turns[0], desk.now)
+    _ = desk.start([])
+    desk.now += 1m
+  }
+
+  desk.deliver(desk.start(["merge"]))
+  _ = desk.start([])
 }
