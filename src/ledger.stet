@@ -1,6 +1,8 @@
 // All that the worker has to remember across a restart. Every edit is a Change, so replaying the
 // saved changes rebuilds the ledger.
 import bytes { Bytes }
+import ./acks { Ack }
+import ./allowance { Allowance, mailbox_of, may_arrive_in_hour }
 import ./conversations { Conversations, Link }
 import ./message { Envelope }
 import ./threads { Conversation, Joined }
@@ -11,6 +13,10 @@ pub type Change =
   | reserved(Conversation, Reserved)
   | merged(Conversation, tickets: List<Text>)
   | delivered(Conversation, key: Text, id: Text)
+  | ack_owed(Ack)
+  | ack_granted(Ack, Moment)
+  | ack_refunded(Ack)
+  | ack_dropped(id: Text)
 
 pub Change is Bytes { is_saved = true }
 
@@ -21,6 +27,9 @@ pub type Ledger {
   with_mail: Set<Conversation> = Set(),
   delivered_keys: Set<Text> = Set(),
   delivered_ids: Set<Text> = Set(),
+  // The acknowledgments that are still to be sent, by their ids.
+  pub readonly owed_acks: Map<Text, Ack> = Map(),
+  allowance: Allowance = Allowance.new(),
   unsaved: List<Change> = [],
 }
 
@@ -83,6 +92,36 @@ pub fn Ledger.note_delivered(edit self, conversation: Conversation, envelope: En
   @record(:delivered(conversation, envelope.key, envelope.id))
 }
 
+// The acknowledgment joins the conversation, since a customer's reply may name nothing else.
+pub fn Ledger.owe_ack(edit self, ack: Ack) {
+  @record(:linked(Link { id: ack.id, earlier: [ack.in_reply_to], sender: ack.to, topic: "" }))
+  @record(:ack_owed(ack))
+}
+
+// Returns whether the acknowledgment may be sent now, and otherwise drops it. It's counted before
+// it's sent, so that a crash can lose one but can't let an extra one through.
+pub fn Ledger.grant_ack(edit self, ack: Ack, now: Moment, limit: Size) -> Bool {
+  claim not @owed_acks.has(ack.id)
+
+  // It's counted in every hour in which it could arrive, and takes none of them over the limit.
+  claim if result {
+    every start: Moment {
+      if may_arrive_in_hour(now, start) {
+        (old @allowance).in_hour(mailbox_of(ack.to), start)
+          < @allowance.in_hour(mailbox_of(ack.to), start)
+          <= limit
+      }
+    }
+  }
+
+  has_room = @allowance.has_room(mailbox_of(ack.to), now, limit)
+  @record(if has_room { :ack_granted(ack, now) } else { :ack_dropped(ack.id) })
+  has_room
+}
+
+// Undoes the latest grant, because the relay certainly didn't take that acknowledgment.
+pub fn Ledger.refund_ack(edit self, ack: Ack) { @record(:ack_refunded(ack)) }
+
 // Returns the changes since the last call. They have to be saved before anything acts on them.
 pub fn Ledger.take_unsaved(edit self) -> List<Change> { replace(edit @unsaved, []) }
 
@@ -102,6 +141,19 @@ pub fn Ledger.apply(edit self, change: Change) {
       @delivered_keys.add(key)
       @delivered_ids.add(id)
     }
+    :ack_owed(ack) => {
+      @owed_acks[ack.id] = ack
+      @delivered_ids.add(ack.id)  // A reply to it has no parent to wait for.
+    }
+    :ack_granted(ack, time) => {
+      @owed_acks.swap_remove(ack.id)
+      @allowance.add(mailbox_of(ack.to), time)
+    }
+    :ack_refunded(ack) => {
+      @owed_acks[ack.id] = ack
+      @allowance.refund(mailbox_of(ack.to))
+    }
+    :ack_dropped(id) => @owed_acks.swap_remove(id)
   }
 }
 

@@ -52,3 +52,26 @@ test "the journal brings back the same ledger"
   expect replayed.has_delivered(samples.envelope(mail("a")))
   expect not replayed.has_delivered(samples.envelope(mail("b")))
 }
+
+fn ack_to(to: Str, id: Str) -> Ack {
+  Ack { id: "{id}@shop.example", to, ticket: "t", subject: "Hi", in_reply_to: "a@shop.example" }
+}
+
+test "a reply to an acknowledgment is in the ticket's conversation" {
+  var ledger = Ledger.new()
+  first = ledger.tickets_for(mail("a"))
+  ledger.owe_ack(ack_to("ann@shop.example", "ack"))
+  expect ledger.tickets_for(mail("b", "ack")) == first
+}
+
+test "an acknowledgment that's over the limit is dropped, and one that's refunded is owed again" {
+  var ledger = Ledger.new()
+  (first, second) = (ack_to("ann@shop.example", "1"), ack_to("ann+2@shop.example", "2"))
+  for ack in [first, second] { ledger.owe_ack(ack) }
+  expect ledger.grant_ack(first, Moment.epoch(), 1)
+  ledger.refund_ack(first)
+  expect ledger.owed_acks.size == 2
+  expect ledger.grant_ack(second, Moment.epoch(), 1)
+  expect not ledger.grant_ack(first, Moment.epoch(), 1)
+  expect ledger.owed_acks.is_empty()
+}
