@@ -1,8 +1,12 @@
 // Owns all of the state. It takes in mail, hands out jobs and records how they ended, one thing at
 // a time, so no two decisions can race.
-import ./jobs { Event, Job }
+import uuid
+import ./acks
+import ./jobs { Event, Job, TicketJob }
 import ./journal { Journal }
 import ./ledger { Ledger }
+import ./message { Message }
+import ./outbox { Outbox }
 import ./schedule { Policy, Schedule, Turn, Waiting }
 import ./spool { Spool }
 import ./threads { Conversation }
@@ -12,10 +16,12 @@ const scan_interval = 1s
 
 pub unique type Desk {
   policy: Policy,
+  address: Text,
   spool: Spool,
   journal: Journal,
   book: Ledger,
   schedule: Schedule,
+  outbox: Outbox,
   // The files in the inbox that are in the schedule.
   scheduled: Set<Text> = Set(),
   // How many scans in a row have failed to read each file.
@@ -25,19 +31,25 @@ pub unique type Desk {
   pub readonly is_idle: Bool = false,
 }
 
-pub fn Desk.open(take folders: Spool, policy: Policy) -> Desk {
+// `address` is the one that acknowledgments come from.
+pub fn Desk.open(take folders: Spool, policy: Policy, address: Str, ack_limit: Size) -> Desk {
   var book = Ledger.new()
   log = Journal.open(folders.state_folder(), edit book)
   var turns = Schedule.new(policy)
   for conversation in book.unmerged() { turns.add_unmerged(conversation, Clock.monotonic()) }
-  Desk { policy, spool: folders, journal: log, book, schedule: turns }
+
+  var to_send = Outbox.new(ack_limit, policy.attempts)
+  for id, _ in book.owed_acks { to_send.add(id) }
+  Desk { policy, address, spool: folders, journal: log, book, schedule: turns, outbox: to_send }
 }
 
-pub fn Desk.is_running(self) -> Bool { @schedule.is_running() }
+pub fn Desk.is_running(self) -> Bool { @schedule.is_running() or @outbox.is_sending }
 
 // When there may be more jobs, if no event comes first.
 pub fn Desk.next_wake(self) -> MonotonicTime {
-  min(@next_scan, @schedule.next_time() else @next_scan)
+  var wake = @next_scan
+  for time in [@schedule.next_time(), @outbox.next_time()] { wake = min(wake, time else wake) }
+  wake
 }
 
 // Returns the jobs that can start now. What they depend on is on disk by then.
@@ -45,9 +57,10 @@ pub fn Desk.start_jobs(edit self) -> List<Job> {
   var started = List<Job>()
   if Clock.monotonic() >= @next_scan { @scan() }
   while @schedule.start(@book, Clock.monotonic()) is some(turn) {
-    if @prepare(turn) is some(job) { started.push(job) }
+    if @prepare(turn) is some(job) { started.push(:ticket(job)) }
   }
 
+  if @outbox.start(edit @book) is some(granted) { started.push(:ack(granted)) }
   @journal.save(edit @book)
   started
 }
@@ -66,7 +79,7 @@ fn Desk.scan(edit self) {
     @scheduled.add(file)
   }
 
-  @is_idle = @schedule.is_finished() and @unreadable.is_empty()
+  @is_idle = @schedule.is_finished() and @outbox.is_finished() and @unreadable.is_empty()
   @next_scan = Clock.monotonic() + scan_interval
 }
 
@@ -75,8 +88,8 @@ fn Desk.record_unreadable(edit self, file: Str, failures: Size, reason: LogLine)
 }
 
 // A backlog can be large, so a message's text is only in memory during its turn.
-fn Desk.prepare(edit self, turn: Turn) -> Job? {
-  waiting = turn.message else return Job {
+fn Desk.prepare(edit self, turn: Turn) -> TicketJob? {
+  waiting = turn.message else return TicketJob {
     turn,
     reserved: @book.tickets_of(turn.conversation),
     mail: none,
@@ -89,7 +102,7 @@ fn Desk.prepare(edit self, turn: Turn) -> Job? {
     @spool.archive(file, envelope)
   } else if @spool.read_again(file, envelope) is some(mail) {
     reserved = @book.reserve(turn.conversation, envelope)
-    return Job { turn, reserved, mail, is_last_attempt: @policy.is_last_attempt(waiting) }
+    return TicketJob { turn, reserved, mail, is_last_attempt: @policy.is_last_attempt(waiting) }
   }
 
   @finish(turn)
@@ -97,29 +110,44 @@ fn Desk.prepare(edit self, turn: Turn) -> Job? {
 }
 
 pub fn Desk.handle(edit self, event: Event) {
-  match event.outcome {
-    :filed(filed) => @record_success(event.job, filed)
-    :failed(reason) => @record_failure(event.job.turn, reason)
-    :outage(reason, pause) => {
+  match event {
+    :ticket(job, :filed(filed)) => @record_success(job, filed)
+    :ticket(job, :failed(reason)) => @record_failure(job.turn, reason)
+    :ticket(job, :outage(reason, pause)) => {
       Log.line("the ticket system is unavailable, so waiting {pause}: {reason}")
-      @schedule.pause(@book, event.job.turn, Clock.monotonic(), pause)
+      @schedule.pause(@book, job.turn, Clock.monotonic(), pause)
     }
+    :ack(ack, sent) => @outbox.finish(edit @book, ack, sent)
   }
+
+  @journal.save(edit @book)
 }
 
-fn Desk.record_success(edit self, job: Job, filed: Filed) {
+fn Desk.record_success(edit self, job: TicketJob, filed: Filed) {
   @book.note_united(job.turn.conversation, job.reserved)
   for ticket in filed.merged { Log.line("merged ticket {ticket} into {filed.ticket}") }
-  if job.turn.message is some(waiting) { @record_delivery(job.turn.conversation, waiting, filed) }
+  if job.turn.message is some(waiting) and job.mail is some(mail) {
+    @record_delivery(job.turn.conversation, waiting.file, mail, filed)
+  }
+
   @finish(job.turn)
 }
 
-fn Desk.record_delivery(edit self, conversation: Conversation, waiting: Waiting, filed: Filed) {
-  Waiting { file, envelope, .. } = waiting
+fn Desk.record_delivery(
+  edit self,
+  conversation: Conversation,
+  file: Str,
+  mail: Message,
+  filed: Filed,
+) {
+  // The file leaves the inbox only once the journal has its delivery.
+  claim before Spool.archive(_, _, _) { Journal.save returned _ }
+
   is_new = not @book.has_mail(conversation)
-  @book.note_delivered(conversation, envelope)
+  @book.note_delivered(conversation, mail.envelope)
+  if is_new { @acknowledge(mail, filed.ticket) }
   @journal.save(edit @book)
-  @spool.archive(file, envelope)
+  @spool.archive(file, mail.envelope)
 
   action: LogLine = if filed.was_reopened {
     "reopened"
@@ -130,6 +158,12 @@ fn Desk.record_delivery(edit self, conversation: Conversation, waiting: Waiting,
   }
 
   Log.line("{file}: {action} ticket {filed.ticket}")
+}
+
+fn Desk.acknowledge(edit self, opener: Message, ticket: Str) {
+  ack = acks.ack_for(opener, ticket, @address, uuid.v4(Random.bytes(16)).text()) else return
+  @book.owe_ack(ack)
+  @outbox.add(ack.id)
 }
 
 fn Desk.record_failure(edit self, turn: Turn, reason: LogLine) {

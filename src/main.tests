@@ -1,7 +1,8 @@
 // These tests run the real main on a simulated machine, against a fake ticket system.
 import server/scenarios {
-  Behavior, Peers, checkpoint, main_host, peer_address, read_file, run_command, set_peer,
-  set_peer_behavior, start_command, wait, write_file,
+  Behavior, Checkpoint, HostProcess, OutgoingCall, Peers, mail_relay_address, checkpoint, main_host,
+  peer_address, read_file, run_command, set_peer, set_peer_behavior, start_command, wait,
+  write_file,
 }
 import ./fake_tickets { FakeTickets }
 import ./samples { mail }
@@ -10,7 +11,11 @@ with scenarios
 with Peers = FakeTickets {}
 
 fn with_desk(story: fn()) {
-  variables: [Str] = ["TICKETS_URL={peer_address("tickets")}", "TICKETS_TOKEN=placeholder"]
+  variables: [Str] = [
+    "TICKETS_URL={peer_address("tickets")}",
+    "TICKETS_TOKEN=placeholder",
+    "SMTP={mail_relay_address("relay")}",
+  ]
   scenarios.run(main, autostart: false, settings: variables, story)
 }
 
@@ -22,9 +27,17 @@ fn files_in(folder: Str) -> List<Text> {
   })
 }
 
+const command = "spool --from help@desk.example"
+
+fn start_worker(options: Str = "") -> HostProcess { start_command("{command} {options}") }
+
+fn acks_since(since: Checkpoint) -> List<OutgoingCall> {
+  since.outgoing_calls("").filter(call => call.peer == "relay")
+}
+
 // Runs the worker until it has nothing left to do, and returns its log.
 fn drain(options: Str = "") -> Text {
-  ended = run_command("spool --drain {options}")
+  ended = run_command("{command} --drain {options}")
   expect ended.exit_code == 0
   ended.stderr
 }
@@ -65,7 +78,7 @@ test "unrelated conversations proceed together, up to the number of jobs" {
   with_desk(() => {
     Peers.delay_ms = 4000
     for n in 0..6 { arrive("{n}", mail("m{n}")) }
-    _ = start_command("spool --jobs 4")
+    _ = start_worker("--jobs 4")
     wait(10s)
     expect files_in("done").size == 4
     wait(10s)
@@ -78,7 +91,7 @@ test "tickets that are being opened as their conversations join end up as one" {
     Peers.delay_ms = 4000
     arrive("1", mail("a"))
     arrive("2", mail("x"))
-    _ = start_command("spool")
+    _ = start_worker()
     wait(2s)
     arrive("3", mail("b", "x a"))
     wait(1m)
@@ -90,7 +103,7 @@ test "a reply that comes first waits briefly for its parent" {
   with_desk(() => {
     arrive("1", mail("b", "a"))
     arrive("2", mail("y", "x"))
-    _ = start_command("spool --hold 10s")
+    _ = start_worker("--hold 10s")
     wait(5s)
     arrive("3", mail("a"))
     wait(3s)
@@ -108,7 +121,7 @@ test "a file that's replaced during its turn isn't taken for done" {
   with_desk(() => {
     Peers.delay_ms = 4000
     arrive("1", mail("a"))
-    _ = start_command("spool")
+    _ = start_worker()
     wait(2s)
     arrive("1", mail("x"))
     wait(1m)
@@ -122,7 +135,7 @@ test "a message that keeps failing is set aside, and can be put back" {
     arrive("1", mail("a", subject: "Bad"))
     arrive("2", mail("b", "a"))
     arrive("3", mail("x"))
-    worker_process = start_command("spool --attempts 3")
+    worker_process = start_worker("--attempts 3")
     wait(5s)
     expect Peers.summary() == "open: x"
     wait(1m)
@@ -145,7 +158,7 @@ test "tickets are merged even if the message that joined them is set aside" {
 
     Peers.poison = "into"
     arrive("3", mail("b", "x a"))
-    worker_process = start_command("spool")
+    worker_process = start_worker()
     wait(5m)
     expect files_in("failed") == ["3"] and Peers.summary() == "open: a; open: x"
 
@@ -178,7 +191,7 @@ test "an outage sets nothing aside, and isn't met with a call for every message"
     for n in 0..20 { arrive("{n}", mail("m{n}")) }
     set_peer("tickets", each(:down, :stall, :status(500), :status(503), :status(401)))
     since = checkpoint()
-    worker_process = start_command("spool --attempts {each(1, 5)} --jobs 2")
+    worker_process = start_worker("--attempts {each(1, 5)} --jobs 2")
     wait(1m)
     expect since.outgoing_calls("PUT").size <= 2 * 13
     expect not worker_process.stderr().contains("will be tried again")
@@ -194,7 +207,7 @@ test "a ticket system that asks for a rest gets it" {
     arrive("1", mail("a"))
     busy = Behavior { path: "/tickets", response: :status(429), headers: [("retry-after", "120")] }
     set_peer_behavior("tickets", busy)
-    _ = start_command("spool --attempts 1")
+    _ = start_worker("--attempts 1")
     wait(1s)
     set_peer("tickets", :ok)
     set_peer_behavior("tickets", Behavior { path: "/tickets" })
@@ -205,17 +218,77 @@ test "a ticket system that asks for a rest gets it" {
   })
 }
 
+test "only a person's new ticket is acknowledged, and a reply to that joins it at once" {
+  with_desk(() => {
+    since = checkpoint()
+    arrive("1", mail("a"))
+    arrive("2", mail("b", "a", from: "bob"))
+    arrive("3", mail("x", from: "eve", header: "Auto-Submitted: auto-replied"))
+    _ = start_worker()
+    wait(5s)
+    [ack] = acks_since(since) else panic("there should be one acknowledgment")
+    expect ack.header("to").contains("ann@shop.example")
+
+    arrive("4", mail("c", subject: "Thanks", header: "In-Reply-To: {ack.header("message-id")}"))
+    wait(5s)
+    expect Peers.summary() == "open: a b c; open: x" and acks_since(since).size == 1
+  })
+}
+
+test "a responder that hides what it is stops at the limit, even across restarts" {
+  with_desk(() => {
+    since = checkpoint()
+    for n in 0..4 {
+      arrive("{n}", mail("m{n}", from: "Ann+{n}"))
+      _ = drain("--ack-limit 2")
+    }
+
+    expect acks_since(since).size == 2 and Peers.tickets.size == 4
+
+    wait(62m)
+    for n in 4..8 { arrive("{n}", mail("m{n}")) }
+    arrive("8", mail("x", from: "bob"))
+    _ = drain("--ack-limit 2")
+    expect acks_since(since).size == 2 + 2 + 1
+  })
+}
+
+test "tickets don't wait for a relay that's down, and their acknowledgments aren't lost" {
+  with_desk(() => {
+    since = checkpoint()
+    set_peer("relay", :down)
+    for n in 0..2 { arrive("{n}", mail("m{n}")) }
+    worker_process = start_worker()
+    wait(450s)
+    expect files_in("done").size == 2
+    worker_process.signal(:kill)
+    _ = worker_process.wait_for_exit(1s)
+
+    set_peer("relay", :ok)
+    _ = drain()
+    expect acks_since(since).size == 2
+  })
+}
+
 test "only one worker can use a spool" {
   with_desk(() => {
-    _ = start_command("spool")
+    _ = start_worker()
     wait(1s)
-    second = run_command("spool --drain")
+    second = run_command("{command} --drain")
     expect second.exit_code == 1 and second.stderr.contains("another worker")
   })
 }
 
 test "a wrong option or setting is refused" {
   with_desk(() => {
-    expect run_command(each("", "spool --jobs 0", "TICKETS_URL=nowhere spool")).exit_code == 2
+    expect run_command(
+      each(
+        "spool",
+        "spool --from help",
+        "{command} --jobs 0",
+        "TICKETS_URL=nowhere {command}",
+        "SMTP=nowhere {command}",
+      )
+    ).exit_code == 2
   })
 }

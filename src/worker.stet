@@ -2,8 +2,7 @@
 import queue { Queue, Request, Response }
 import tasks
 import ./desk { Desk }
-import ./jobs { Event, Job }
-import ./tickets { TicketSystem }
+import ./jobs { Event, Job, Services }
 
 shared port Jobs = Queue<Job> { handle }
 shared port Events = Queue<Event> { handle }
@@ -12,12 +11,14 @@ fn job_queue(take request: Request<Job>) -> Response<Job> { Jobs.handle(request)
 fn event_queue(take request: Request<Event>) -> Response<Event> { Events.handle(request) }
 
 // With `drains`, this returns once there's nothing left to do.
-pub fn run(edit state: Desk, system: TicketSystem, max_jobs: Size, drains: Bool) {
+pub fn run(edit state: Desk, services: Services, max_conversations: Size, drains: Bool) {
+  max_jobs = max_conversations + 1  // One more sends the acknowledgments.
+
   // The desk never has more jobs under way than these hold, so nobody waits to add to them.
   with Jobs = Queue<Job>.new(max_jobs), Events = Queue<Event>.new(max_jobs) {
     tasks.cancel_when(
       () => coordinate(edit state, drains),
-      () => tasks.each_index(max_jobs, _ => perform_jobs(system)),
+      () => tasks.each_index(max_jobs, _ => perform_jobs(services)),
     )
   }
 }
@@ -36,8 +37,8 @@ fn coordinate(edit state: Desk, drains: Bool) {
   }
 }
 
-fn perform_jobs(system: TicketSystem) {
+fn perform_jobs(services: Services) {
   while queue.pop(job_queue) is :ok(job) {
-    if not queue.put(event_queue, jobs.perform(system, job)) { return }
+    if not queue.put(event_queue, jobs.perform(services, job)) { return }
   }
 }

@@ -3,5 +3,5 @@
 set -eu
 
 "$PROGRAM" --help | grep -q usage
-TICKETS_URL=$URL TICKETS_TOKEN=placeholder "$PROGRAM" spool --drain
+TICKETS_URL=$URL TICKETS_TOKEN=placeholder SMTP=log "$PROGRAM" spool --from help@desk.example --drain
 test -d spool/new
