@@ -28,7 +28,8 @@ pub unique type Desk {
   unreadable: Map<Text, Size> = Map(),
   next_scan: MonotonicTime = MonotonicTime.distant_past(),
   // Whether the last scan found nothing to do, with no job under way.
-  pub readonly is_idle: Bool = false,
+  is_idle: Bool = false,
+  is_stopping: Bool = false,
 }
 
 // `address` is the one that acknowledgments come from.
@@ -43,10 +44,17 @@ pub fn Desk.open(take folders: Spool, policy: Policy, address: Str, ack_limit: S
   Desk { policy, address, spool: folders, journal: log, book, schedule: turns, outbox: to_send }
 }
 
-pub fn Desk.is_running(self) -> Bool { @schedule.is_running() or @outbox.is_sending }
+pub fn Desk.is_done(self, drains: Bool) -> Bool {
+  if @is_stopping {
+    not @schedule.is_running() and not @outbox.is_sending
+  } else {
+    drains and @is_idle
+  }
+}
 
 // When there may be more jobs, if no event comes first.
 pub fn Desk.next_wake(self) -> MonotonicTime {
+  if @is_stopping { return MonotonicTime.distant_future() }
   var wake = @next_scan
   for time in [@schedule.next_time(), @outbox.next_time()] { wake = min(wake, time else wake) }
   wake
@@ -54,6 +62,7 @@ pub fn Desk.next_wake(self) -> MonotonicTime {
 
 // Returns the jobs that can start now. What they depend on is on disk by then.
 pub fn Desk.start_jobs(edit self) -> List<Job> {
+  if @is_stopping { return [] }
   var started = List<Job>()
   if Clock.monotonic() >= @next_scan { @scan() }
   while @schedule.start(@book, Clock.monotonic()) is some(turn) {
@@ -118,6 +127,7 @@ pub fn Desk.handle(edit self, event: Event) {
       @schedule.pause(@book, job.turn, Clock.monotonic(), pause)
     }
     :ack(ack, sent) => @outbox.finish(edit @book, ack, sent)
+    :stop => @is_stopping = true
   }
 
   @journal.save(edit @book)

@@ -10,7 +10,7 @@ pub data Services { system: TicketSystem, mailer: Mailer }
 pub type Job = ticket(TicketJob) | ack(Granted)
 pub data TicketJob { turn: Turn, reserved: List<Reserved>, mail: Message?, is_last_attempt: Bool }
 
-pub type Event = ticket(TicketJob, Outcome) | ack(Ack, Sent)
+pub type Event = ticket(TicketJob, Outcome) | ack(Ack, Sent) | stop
 pub type Outcome = filed(Filed) | failed(reason: LogLine) | outage(reason: LogLine, pause: Duration)
 
 pub fn perform(services: Services, take job: Job) -> Event {

@@ -5,6 +5,7 @@
 import cli
 import io
 import smtp
+import sockets
 import web
 import ./acks { Mailer }
 import ./desk { Desk }
@@ -32,6 +33,9 @@ Options is cli.Cli { spool as "SPOOL", from as "--from ADDRESS" }
 type Jobs = Int where 1 <= it <= 256
 type Attempts = Size where it >= 1
 type Delay = Duration where it >= 0s
+
+// How long the jobs that are under way have to finish, after a signal.
+const grace = 1m
 
 fn run(options: Options, services: Services) -> u8 {
   top = options.spool.path()
@@ -64,5 +68,10 @@ fn main() -> u8 {
     return io.report(2, "threader: {e}")
   }
 
-  run(options, services) catch e { io.report(1, "threader: {e}") }
+  (exit_code, received) = sockets.until_signal([:int, :term, :hup], grace, () => {
+    run(options, services) catch e { io.report(1, "threader: {e}") }
+  })
+
+  if received is some(signal) { Signals.exit_with_signal(signal) }
+  exit_code
 }

@@ -270,6 +270,22 @@ test "tickets don't wait for a relay that's down, and their acknowledgments aren
   })
 }
 
+test "a signal lets the jobs that are under way finish, and starts no more" {
+  with_desk(() => {
+    since = checkpoint()
+    Peers.delay_ms = 4000
+    for n in 0..3 { arrive("{n}", mail("m{n}")) }
+    worker_process = start_worker("--jobs 2")
+    wait(2s)
+    worker_process.signal(:term)
+    expect worker_process.wait_for_exit(10s) == 143
+    expect files_in("done").size == 2 and files_in("new") == ["2"]
+
+    _ = drain()
+    expect acks_since(since).size == 3
+  })
+}
+
 test "only one worker can use a spool" {
   with_desk(() => {
     _ = start_worker()
