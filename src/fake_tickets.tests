@@ -66,6 +66,13 @@ pub fn FakeTickets.summary(self) -> Text {
     .join("; ")
 }
 
+pub fn FakeTickets.texts_of_open_tickets(self) -> List<List<Text>> {
+  @tickets.values()
+    .filter(ticket => ticket.status == "open")
+    .map(ticket => ticket.texts.values().sorted())
+    .sorted()
+}
+
 pub fn FakeTickets.close_all(edit self) {
   for _, edit ticket in @tickets {
     if ticket.status == "open" { ticket.status = "closed" }

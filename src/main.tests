@@ -1,8 +1,8 @@
 // These tests run the real main on a simulated machine, against a fake ticket system.
 import server/scenarios {
   Behavior, Checkpoint, HostProcess, OutgoingCall, Peers, mail_relay_address, checkpoint, main_host,
-  peer_address, read_file, run_command, set_peer, set_peer_behavior, start_command, wait,
-  write_file,
+  peer_address, read_file, remove_file, run_command, set_peer, set_peer_behavior, start_command,
+  wait, write_file,
 }
 import ./fake_tickets { FakeTickets }
 import ./samples { mail }
@@ -306,5 +306,112 @@ test "a wrong option or setting is refused" {
         "SMTP=nowhere {command}",
       )
     ).exit_code == 2
+  })
+}
+
+// ## Faults, and mail in any order
+
+// Enough faults in a row rightly set a message aside. This is what an operator does next.
+fn put_back_failed() {
+  for name in files_in("failed") {
+    expect read_file("spool/failed.log") is some(log) and log.contains("Z {name}: ")
+    arrive(name, read_file("spool/failed/{name}") else panic("it was listed"))
+    remove_file("spool/failed/{name}")
+  }
+}
+
+test "whatever fails, a conversation ends with one ticket, and no more than the limit is sent" {
+  with_desk(() => {
+    since = checkpoint()
+    arrive("1", mail("a"))
+    _ = drain("--ack-limit 2")
+
+    arrive("2", mail("x"))
+    arrive("3", mail("other"))
+    _ = simulate(() => run_command("{command} --drain --ack-limit 2"))
+    put_back_failed()
+    arrive("4", mail("b", "x a"))
+    _ = drain("--ack-limit 2")
+    wait(1m)  // Calls that were held up arrive in this time.
+
+    expect Peers.texts_of_open_tickets() == [["a", "b", "x"], ["other"]]
+    expect 1 <= acks_since(since).size <= 2
+    expect files_in("done").size == 4 and files_in("new").is_empty()
+  })
+}
+
+test "whatever fails during a merge, one ticket is left, with each message once" {
+  with_desk(() => {
+    arrive("1", mail("a"))
+    arrive("2", mail("x"))
+    _ = drain("--ack-limit 0")
+    Peers.close_all()
+
+    arrive("3", mail("b", "x a"))
+    _ = simulate(() => run_command("{command} --drain --ack-limit 0"))
+    put_back_failed()
+    _ = drain("--ack-limit 0")
+    wait(1m)
+    expect Peers.summary() == "open: a x b" and files_in("done").size == 3
+  })
+}
+
+type Id = a | b | c | d | e | f
+type Sender = ann | bob
+type Pause = Int where 0 <= it <= 3
+
+data Arrival { id: Id, earlier: (Id?, Id?), sender: Sender, pause: Pause, kills_worker: Bool }
+
+fn Arrival.names(self) -> List<Text> {
+  [@earlier.0, @earlier.1].filter_map(id => id.map(each => "{each.name}"))
+}
+
+// Puts messages that share an id in one group, and returns each group's texts.
+fn expected_tickets(arrivals: [Arrival]) -> List<List<Text>> {
+  var groups = List<(Set<Text>, List<Text>)>()
+  for number, arrival in arrivals {
+    var ids = Set.of(arrival.names()), texts: List<Text> = ["{arrival.id.name}{number}"]
+    ids.add(arrival.id.name)
+    for (other_ids, other_texts) in groups.filter(group => group.0.has_any(ids)) {
+      ids.add_all(other_ids)
+      texts.extend(other_texts)
+    }
+
+    groups.retain(group => not group.0.has_any(ids))
+    groups.push((ids, texts.sorted()))
+  }
+
+  groups.map(group => group.1).sorted()
+}
+
+test "in any order, with kills and a flaky ticket system, each conversation gets one ticket" (
+  arrivals: [Arrival; 6],
+) {
+  with_desk(() => {
+    since = checkpoint()
+    options = "--hold 2s --retry-delay 1s --attempts 100 --ack-limit 1"
+    Peers.delay_ms = 700
+    set_peer("tickets", :flaky(20))
+    var worker_process = start_worker(options)
+    for number, arrival in arrivals {
+      file = mail(arrival.id.name, arrival.names().join(" "), arrival.sender.name)
+      arrive("{number}", file.replace("\n> ", "{number}\n> "))
+      wait(1s * arrival.pause)
+      if arrival.kills_worker {
+        worker_process.signal(:kill)
+        _ = worker_process.wait_for_exit(1s)
+        worker_process = start_worker(options)
+      }
+    }
+
+    worker_process.signal(:kill)
+    _ = worker_process.wait_for_exit(1s)
+    _ = drain(options)
+    wait(1m)
+
+    expect Peers.texts_of_open_tickets() == expected_tickets(arrivals)
+    for sender in Sender.all {
+      expect acks_since(since).count(ack => ack.header("to").contains(sender.name)) <= 1
+    }
   })
 }

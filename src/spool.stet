@@ -11,7 +11,11 @@ pub type Spool { top: Path }
 const parse_limits = tasks.Limits { cpu: :total(10s) }
 
 pub fn Spool.create(top: Path) -> Spool {
-  for name in ["new", "done", "state"] { io.make_folders("{top}/{name}") }
+  for name in ["done", "failed", "new", "state"] {
+    io.make_folders("{top}/{name}")
+    io.sync("{top}/{name}")  // An earlier run may have been killed in the middle of a move.
+  }
+
   Spool { top }
 }
 
@@ -41,7 +45,7 @@ pub fn Spool.read_again(self, file: Str, envelope: Envelope) -> Message? {
 pub fn Spool.archive(self, file: Str, envelope: Envelope) {
   if @read_again(file, envelope) is none { return }
   io.make_folders("{@top}/done")
-  @move(file, "{@top}/done/{envelope.key}.eml")
+  @move(file, "{@top}/done", "{envelope.key}.eml")
 }
 
 // Moves a file to failed/, and adds the reason to failed.log.
@@ -51,10 +55,16 @@ pub fn Spool.set_aside(self, file: Str, reason: LogLine) {
   name: Text = if is_taken { "{uuid.v4(Random.bytes(16))}.eml" } else { file }
   line: LogLine = "{Clock.now()} {name}: {reason}"
   io.append_lines("{@top}/failed.log", "{line}\n")
-  @move(file, "{@top}/failed/{name}")
+  @move(file, "{@top}/failed", name)
 }
 
-// If a power cut undoes a move, the file is just dealt with again.
-fn Spool.move(self, file: Str, to: Path) {
-  io.rename(@in_inbox(file), to, durable: false) catch io.Error { reason: :missing, .. } {}
+fn Spool.move(self, file: Str, folder: Path, name: Str) {
+  // A durable rename would open the file, which may be one that can't be read.
+  io.rename(
+    @in_inbox(file),
+    "{folder}/{name}",
+    durable: false,
+  ) catch io.Error { reason: :missing, .. } {}
+  io.sync(folder)
+  io.sync("{@top}/new")
 }
