@@ -6,13 +6,15 @@ import unicode
 // anything.
 pub fn strip(text: Str) -> Text {
   lines = text.lines()
-  var kept = List<Str>()
+  var kept = List<Str>(), may_have_attribution = false
   for at, line in lines {
     if starts_copied_message(lines[at..]) { break }
     if is_quoted(line) {
-      if at == 0 or not is_quoted(lines[at - 1]) { drop_attribution(edit kept) }
+      if may_have_attribution { drop_attribution(edit kept) }
+      may_have_attribution = false
     } else if not line.is_blank() or kept.last() is some(last) and not last.is_blank() {
       kept.push(line.trim_end())
+      if not line.is_blank() { may_have_attribution = true }
     }
   }
 

@@ -27,6 +27,11 @@ test "a message that's only a quotation is kept whole" {
   expect strip("") == ""
 }
 
+test "a long line before many quotations is only examined once" {
+  line = "On {"x".repeat(1_000_000)}:"
+  expect strip(line + "\n\n> Try again.".repeat(100_000)).size == line.size
+}
+
 table Line    | text: Str {
   own         | "It broke."
   quoted      | "> Try again."
