@@ -1,5 +1,6 @@
 // Owns all of the state. It takes in mail, hands out jobs and records how they ended, one thing at
 // a time, so no two decisions can race.
+import tasks
 import uuid
 import ./acks
 import ./jobs { Event, Job, TicketJob }
@@ -79,7 +80,12 @@ fn Desk.scan(edit self) {
   for file in @spool.list() {
     if @scheduled.has(file) { continue }
     mail = @spool.read(file) catch e {
-      @record_unreadable(file, (unreadable.get(file) else 0) + 1, "{e}")
+      match e {
+        // Parsing it again would only hold everyone up again.
+        tasks.StopReport(stop) => @set_aside(file, "{stop}")
+        else => @record_unreadable(file, (unreadable.get(file) else 0) + 1, "{e}")
+      }
+
       continue
     }
 

@@ -31,7 +31,7 @@ Options is cli.Cli { spool as "SPOOL", from as "--from ADDRESS" }
 
 // Each job has a task and a connection of its own.
 type Jobs = Int where 1 <= it <= 256
-type Attempts = Size where it >= 1
+type Attempts = Int where it >= 1
 type Delay = Duration where it >= 0s
 
 // How long the jobs that are under way have to finish, after a signal.

@@ -14,7 +14,7 @@ const retry_delay = 1m
 
 pub type Outbox {
   limit: Size,
-  attempts: Size,
+  attempts: Int,
   // The ids of the acknowledgments to send.
   agenda: Agenda<Text> = Agenda.new(),
   deferrals: Map<Text, Int> = Map(),
@@ -22,7 +22,7 @@ pub type Outbox {
   pub readonly is_sending: Bool = false,
 }
 
-pub fn Outbox.new(limit: Size, attempts: Size) -> Outbox { Outbox { limit, attempts } }
+pub fn Outbox.new(limit: Size, attempts: Int) -> Outbox { Outbox { limit, attempts } }
 pub fn Outbox.add(edit self, id: Str) { @agenda.add(id, Clock.monotonic()) }
 pub fn Outbox.is_finished(self) -> Bool { not @is_sending and @agenda.next_time() is none }
 

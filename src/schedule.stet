@@ -23,7 +23,7 @@ fn Lane.delay(edit self, until: MonotonicTime) { @not_before = max(@not_before, 
 pub data Policy {
   max_running: Size = 8,
   hold: Duration = 30s,         // how long a reply waits for a parent that hasn't arrived
-  attempts: Size = 5,           // how many times a message may fail
+  attempts: Int = 5,            // how many times a message may fail
   retry_delay: Duration = 10s,  // the wait after its first failure, which doubles after each one
 }
 

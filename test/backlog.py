@@ -77,9 +77,9 @@ def work_until(done_count, ending):
 
 
 system = TicketSystem(PORT, delay=0.002)
-system.handle_error = lambda *_: None  # A killed worker resets its connections.
 socketserver.ThreadingTCPServer.allow_reuse_address = True
 for server in system, socketserver.ThreadingTCPServer(("127.0.0.1", PORT + 1), Relay):
+    server.handle_error = lambda *_: None  # A killed worker resets its connections.
     threading.Thread(target=server.serve_forever, daemon=True).start()
 
 for folder in "new", "done":
