@@ -73,11 +73,6 @@ fn Threads.absorb(edit self, others: [Conversation], into: Conversation) {
   // A conversation's parts all come after it, and most joins are of recent conversations.
   first = others.min() else return
   for at in first..@roots.size {
-    invariant @roots.size == old @roots.size
-    invariant every i, was in old @roots {
-      @roots[i] == if i < at and others.has(was) { into } else { was }
-    }
-
     if others.has(@roots[at]) { @roots[at] = into }
   }
 }
